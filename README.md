@@ -1,0 +1,3 @@
+# Reference List Checkup
+
+Checks a manuscript's reference list, as SPEC.md describes.
