@@ -25,7 +25,7 @@ pub fn Fields.title(self) -> Text { phrase(@tokens[@title_start..@journal_start]
 pub fn Fields.journal(self) -> Text { phrase(@tokens[@journal_start..]) }
 
 // Returns whether the author says that it's a notice that they cite.
-pub fn Fields.cites_notice(self) -> Bool { titles.parse(@title()).notice() is not none }
+pub fn Fields.cites_notice(self) -> Bool { titles.announces_notice(@title()) }
 
 const edge_marks = ascii_set(".,;:\" ")
 

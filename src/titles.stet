@@ -33,8 +33,7 @@ pub data Title { label: Label?, text: Text }
 
 // A label has to be set off by punctuation, since "Correction of scoliosis" is a paper.
 pub fn parse(title: Str) -> Title {
-  spaced = title.replace(" - ", ": ").replace(" – ", ": ").replace("--", ": ")
-  text = unicode.trim_where(spaced, c => is_separator(c) or c == ' ')
+  text = unicode.trim_where(dashes_to_colons(title), c => is_separator(c) or c == ' ')
   (head, rest) = unicode.split_prefix_where(text, c => not is_separator(c))
   if read_label(head) is some(label) {
     return Title { label, text: unicode.trim_where(rest, c => is_separator(c) or c == ' ') }
@@ -52,6 +51,17 @@ pub fn parse(title: Str) -> Title {
   Title { label: none, text: title }
 }
 
+// Looks at every phrase, so that it also works on a title that still has its authors in front.
+pub fn announces_notice(text: Str) -> Bool {
+  unicode
+    .split_where(dashes_to_colons(text), c => is_separator(c))
+    .any(phrase => parse(phrase).notice() is not none)
+}
+
+fn dashes_to_colons(text: Str) -> Text {
+  text.replace(" - ", ": ").replace(" – ", ": ").replace("--", ": ")
+}
+
 fn is_separator(c: Char) -> Bool {
   c is ':' | '.' | '—' | '"' | '“' | '”' | '‘' | '[' | ']' | '(' | ')'
 }
@@ -61,7 +71,7 @@ fn read_label(phrase: Str) -> Label? {
 }
 
 // Returns the kind of notice that this is the title of, or none for a paper.
-pub fn Title.notice(self) -> Label? {
+fn Title.notice(self) -> Label? {
   label = try @label
   if label.is_notice { label } else { none }
 }

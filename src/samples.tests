@@ -1,0 +1,22 @@
+// Records that several modules' tests use.
+import ./doi { Doi }
+import ./work { Author, Work }
+
+pub fn doi_of(suffix: Str) -> Doi { Doi { name: "10.5555/{suffix}" } }
+
+pub fn salt() -> Work {
+  Work {
+    doi: doi_of("salt"),
+    kind: "article",
+    title: "Dietary salt and disturbed sleep: a cohort study",
+    authors: [
+      Author { family: "Ames", given: "Jane Dora" },
+      Author { family: "Müller", given: "Fay" },
+    ],
+    year: 2001,
+    journal: "Journal of Sleep Research",
+    volume: "12",
+    issue: "3",
+    pages: "45-49",
+  }
+}
