@@ -66,9 +66,10 @@ fn compare_exactly(typed: Text?, indexed: Text?) -> Agreement {
   if ours.equals_no_case_ascii(theirs) { :agrees } else { :differs }
 }
 
-// Ends the authors where the work's own names end, unless the title already matches.
+// Ends the authors where the work's own names end, unless what follows them already matches.
 fn with_authors_of(fields: Fields, work: Work) -> Fields {
   if compare_title(with_journal_of(fields, work), work) is :same { return fields }
+  if fields.title() == "" and compare_journal(fields.journal(), work) is :agrees { return fields }
 
   end = end_of_names(fields.tokens, work) else return fields
   moved = Fields { ..fields, title_start: end, journal_start: max(end, fields.journal_start) }
