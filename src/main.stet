@@ -1,26 +1,42 @@
 // refcheck [FILE]
 //
 // Checks the reference list in FILE, or on standard input, and prints a report for the editor.
+// INDEX_URL and NOTICES_URL say where the publication index and the notice server are.
 import cli
+import client
+import error
 import io
+import settings
+import ./checkup
 import ./reference_list
+import ./report
+import ./servers { Servers }
 
-// Checks a manuscript's reference list.
-data Options { file: cli.File? }
+// Checks a manuscript's reference list against the servers at INDEX_URL and NOTICES_URL.
+data Options {
+  file: cli.File?,  // the list, as UTF-8 text. Without it, standard input is read
+}
 
 Options is cli.Cli { file as "FILE" }
 
+fn configured_servers() -> Servers {
+  index = settings.url("INDEX_URL") else fail error.bad_request("INDEX_URL isn't set")
+  notices = settings.url("NOTICES_URL") else fail error.bad_request("NOTICES_URL isn't set")
+  Servers(index, notices)
+}
+
 fn main() -> u8 {
   options = cli.read<Options>("refcheck") catch e { return cli.report(e) }
+  sources = configured_servers() catch e { return io.report(2, "refcheck: {e}") }
   input = io.reader_or_stdin(options.file?.path()).read_all() catch e {
     return io.report(2, "refcheck: {e}")
   }
 
   text = input.utf8() else return io.report(2, "refcheck: the list has to be saved as UTF-8 text")
+  references = reference_list.split(text)
+  if references.is_empty() { return io.report(2, "refcheck: the list has no references") }
 
-  for reference in reference_list.split(text) {
-    Console.print("[{reference.number}] {reference.body}")
-  }
-
+  findings = with Http = client.new_pool(quiet: true) { checkup.check_all(references, sources) }
+  for line in report.lines(references, findings) { Console.print(line) }
   0
 }
