@@ -7,6 +7,7 @@ import client
 import error
 import io
 import settings
+import time
 import ./checkup
 import ./reference_list
 import ./report
@@ -37,6 +38,7 @@ fn main() -> u8 {
   if references.is_empty() { return io.report(2, "refcheck: the list has no references") }
 
   findings = with Http = client.new_pool(quiet: true) { checkup.check_all(references, sources) }
-  for line in report.lines(references, findings) { Console.print(line) }
-  0
+  entries = report.entries(references, findings, time.date(Clock.now()))
+  for line in report.lines(entries) { Console.print(line) }
+  report.exit_code(entries)
 }

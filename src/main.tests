@@ -25,8 +25,21 @@ fn library() -> Library {
       Work { ..paper("next-survey", "Bell", "Annual tea survey"), year: 2011 },
       paper("coffee-notice", "Cole", "Coffee cures colds"),  // Only its link shows what it is.
       paper("coffee", "Cole", "Coffee cures colds"),
+      paper("draft", "Dunn", "Naps improve recall"),
+      paper("naps", "Dunn", "Memory after a short rest"),
+      paper("owls", "Eno", "RETRACTED: Owls hunt by night"),
+      paper("bats", "Fox", "RETRACTED: Bats are blind"),
     ],
-    links: [link(:retraction, "coffee-notice", "coffee", "2012-05-01")],
+    links: [
+      link(:retraction, "coffee-notice", "coffee", "2012-05-01"),
+      link(:published, "second-draft", "draft", "2010-06-01"),
+      link(:published, "naps", "second-draft", "2011-01-01"),
+      link(:withdrawal, "naps-notice", "naps", "2013-01-01"),
+      link(:correction, "naps-fix", "naps", "2012-01-01"),
+      link(:concern, "owls-worry", "owls", ""),
+      link(:retraction, "owls-notice", "owls", "2012-01-01"),
+      link(:reinstatement, "owls-back", "owls", "2014-01-01"),
+    ],
   }
 }
 
@@ -63,6 +76,73 @@ test "a rival that the typed year hides still stops the rewrite" {
   with_servers(() => {
     expect first_line("Bell A. Annual tea survey. Gut 2010")
       == "[1] Bell A. Annual tea survey. Gut 2010"
+  })
+}
+
+fn marks_of(list: Str) -> Text {
+  check(list).stdout
+    .lines()
+    .filter_map(line => line.strip_prefix("    ** ")?.trim_suffix(" **"))
+    .join("|")
+}
+
+test "a sound reference gets no mark, and what was changed is named" {
+  with_servers(() => {
+    run = check("Ames J. Dietary salt and disturbed sleep. J Sleep Res 1998;12:54")
+    expect run.exit_code == 0
+    expect run.stdout.ends_with("    changed: year, pages\n\n1 reference, 0 marked for attention\n")
+  })
+}
+
+test "a draft is followed to its published version, and to that one's notices" {
+  with_servers(() => {
+    expected = """
+      [1] Dunn A. Naps improve recall. Gut. 2010. doi:10.5555/draft
+          typed: Dunn A.  Naps improve recall
+          ** WITHDRAWN, SUPERSEDED, CORRECTED **
+          2010-06-01: 10.5555/draft published as 10.5555/second-draft
+          2011-01-01: 10.5555/second-draft published as 10.5555/naps
+          2012-01-01: 10.5555/naps corrected by 10.5555/naps-fix
+          2013-01-01: 10.5555/naps withdrawn by 10.5555/naps-notice
+
+      1 reference, 1 marked for attention
+          WITHDRAWN: 1
+          SUPERSEDED: 1
+          CORRECTED: 1
+
+      """
+    expect check("Dunn A.  Naps improve recall") == CommandResult { exit_code: 1, stdout: expected }
+  })
+}
+
+test "each kind of trouble has its mark" {
+  with_servers(() => {
+    expect marks_of(coffee) == "WITHDRAWN"
+    expect marks_of("Fox A. Bats are blind") == "WITHDRAWN"
+    expect marks_of("Eno A. Owls hunt by night") == "CONCERN, REINSTATED"
+    expect marks_of("Bell A. Annual tea survey") == "DOUBTFUL"
+    expect marks_of("Gray A. Unheard of") == "NOT FOUND"
+    expect marks_of("Cole A. Retraction: Coffee cures colds") == "NOTICE"
+    expect marks_of("Ames J, J Sleep Res 2001;12:45; Cole A. Coffee cures colds") == "EXTRA TEXT"
+  })
+}
+
+test "a doubtful reference shows which candidates are withdrawn, and which are notices" {
+  with_servers(() => {
+    expect check("Gray A. Coffee cures colds").stdout.lines()[2..7] == [
+      "    ** MAYBE WITHDRAWN, DOUBTFUL **",
+      "    why: no candidate fits well enough",
+      "    candidate (35 points; WITHDRAWN; differs in authors): Cole A. Coffee cures colds. Gut. 2010. doi:10.5555/coffee",
+      "    candidate (35 points; a notice; differs in authors): Cole A. Coffee cures colds. Gut. 2010. doi:10.5555/coffee-notice",
+      "      2012-05-01: 10.5555/coffee retracted by 10.5555/coffee-notice",
+    ]
+  })
+}
+
+test "a notice's DOI doesn't make it the paper" {
+  with_servers(() => {
+    expect first_line("{coffee} doi:10.5555/coffee-notice").ends_with("doi:10.5555/coffee")
+    expect check("doi:10.5555/coffee-notice").stdout.contains("why: only notices were found")
   })
 }
 

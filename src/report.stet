@@ -1,26 +1,69 @@
 // The report for the editor, as a list of lines.
 import printf
+import time { Date }
 import ./checkup { Finding }
 import ./citation
+import ./marks { Mark }
 import ./reference_list { Reference }
 
-pub fn lines(references: [Reference], findings: [Finding]) -> List<Text> {
+pub data Entry { reference: Reference, wording: Text, marks: List<Mark>, details: List<Text> }
+
+pub fn entries(references: [Reference], findings: [Finding], today: Date) -> List<Entry> {
   require findings.size == references.size
 
-  var report = List<Text>()
-  for at, reference in references { report.append(entry(reference, findings[at])) }
+  var report = List<Entry>()
+  for at, reference in references { report.push(entry(reference, findings[at], today)) }
   report
 }
 
-fn entry(reference: Reference, finding: Finding) -> List<Text> {
-  var shown: List<Text> = [
-    "[{reference.number}] {printf.replace_control_chars(wording(reference, finding))}",
-  ]
-  for line in reference.lines { shown.push("    typed: {line}") }
+fn entry(reference: Reference, finding: Finding, today: Date) -> Entry {
+  Entry {
+    reference,
+    wording: if finding.outcome is :matched(chosen) {
+      citation.tidy(chosen.work)
+    } else {
+      reference.body
+    },
+    marks: marks.marks_for(finding, today),
+    details: marks.details(finding, today),
+  }
+}
+
+pub fn lines(report: [Entry]) -> List<Text> {
+  report.flat_map(item => item.lines()) + summary(report)
+}
+
+// A server's text has its control characters replaced, so that it can't forge a line.
+fn Entry.lines(self) -> List<Text> {
+  var shown: List<Text> = ["[{@reference.number}] {one_line(@wording)}"]
+  for line in @reference.lines { shown.push("    typed: {line}") }
+  if not @marks.is_empty() {
+    shown.push("    ** {@marks.map(mark => mark.title).join(", ")} **")
+  }
+
+  for detail in @details { shown.push("    {one_line(detail)}") }
   shown.push("")
   shown
 }
 
-fn wording(reference: Reference, finding: Finding) -> Text {
-  if finding.outcome is :matched(chosen) { citation.tidy(chosen.work) } else { reference.body }
+fn one_line(text: Str) -> Text {
+  printf.replace_control_chars(text.replace("\t", " ").replace("\n", " "))
+}
+
+fn summary(report: [Entry]) -> List<Text> {
+  marked = report.count(item => not item.marks.is_empty())
+  var shown: List<Text> = [
+    "{report.size.with_noun("reference", "references")}, {marked} marked for attention",
+  ]
+  for mark in Mark.all {
+    numbers = report.filter(item => item.marks.has(mark)).map(item => item.reference.number)
+    if not numbers.is_empty() { shown.push("    {mark.title}: {numbers.join(", ")}") }
+  }
+
+  shown
+}
+
+pub fn exit_code(report: [Entry]) -> u8 {
+  if report.any(item => item.marks.has(:not_checked)) { return 3 }
+  if report.any(item => not item.marks.is_empty()) { 1 } else { 0 }
 }

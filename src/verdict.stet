@@ -114,3 +114,19 @@ spec fn wins(candidates: [Candidate], at: Int, cites_notice: Bool) -> Bool {
       }
     }
 }
+
+pub table Doubt | reason: Str {
+  only_notices  | "only notices were found, and not the paper itself"
+  only_papers   | "it seems to cite a notice, and none was found"
+  too_weak      | "no candidate fits well enough"
+  too_close     | "no candidate clearly beats the rest"
+}
+
+// Says why there's no winner.
+pub fn doubt(candidates: [Candidate], cites_notice: Bool) -> Doubt {
+  scores = candidates
+    .filter(candidate => candidate.is_notice() == cites_notice)
+    .map(candidate => points(candidate.evidence))
+  best = scores.max() else return if cites_notice { :only_papers } else { :only_notices }
+  if best < points_to_win { :too_weak } else { :too_close }
+}
