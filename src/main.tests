@@ -146,6 +146,28 @@ test "a notice's DOI doesn't make it the paper" {
   })
 }
 
+test "duplicates are marked at both ends, and both stay in the list" {
+  (first, second) = each(
+    ("Cole A. Coffee cures colds", "https://doi.org/10.5555/COFFEE"),
+    ("Dunn A. Naps improve recall", "Dunn A. Memory after a short rest"),
+    ("Gray A. Unheard of.", "GRAY, A: Unheard of"),
+    ("Gray A. Unheard of. doi:10.1/x", "doi:10.1/x"),
+  )
+  with_servers(() => {
+    blocks = check("1. {first}\n2. Fox A. Bats are blind\n9. {second}").stdout
+      .split_text("\n\n")
+      .map(block => "{block}")
+    expect blocks[0].ends_with("same paper as [9]") and blocks[2].ends_with("same paper as [1]")
+    expect blocks[3].contains("DUPLICATE: 1, 9\n")
+  })
+}
+
+test "a paper and its notice aren't duplicates" {
+  with_servers(() => {
+    expect marks_of("{coffee}\n5. Cole A. Retraction: Coffee cures colds") == "WITHDRAWN|NOTICE"
+  })
+}
+
 test "the list comes from a file or from standard input" {
   with_servers(() => { expect run_command("list") == check(coffee) })
 }

@@ -15,17 +15,18 @@ pub table Mark    | title: Str {
   doubtful        | "DOUBTFUL"
   concern         | "CONCERN"
   notice          | "NOTICE"
+  duplicate       | "DUPLICATE"
   superseded      | "SUPERSEDED"
   reinstated      | "REINSTATED"
   corrected       | "CORRECTED"
   extra_text      | "EXTRA TEXT"
 }
 
-pub fn marks_for(finding: Finding, today: Date) -> List<Mark> {
-  Mark.all.filter(mark => applies(mark, finding, today))
+pub fn marks_for(finding: Finding, is_duplicate: Bool, today: Date) -> List<Mark> {
+  Mark.all.filter(mark => applies(mark, finding, is_duplicate, today))
 }
 
-fn applies(mark: Mark, finding: Finding, today: Date) -> Bool {
+fn applies(mark: Mark, finding: Finding, is_duplicate: Bool, today: Date) -> Bool {
   outcome = finding.outcome
   match mark {
     :withdrawn => outcome is :matched(chosen) and is_withdrawn(chosen, today)
@@ -36,6 +37,7 @@ fn applies(mark: Mark, finding: Finding, today: Date) -> Bool {
     :doubtful => outcome is :doubtful(_)
     :concern => outcome is :matched(chosen) and has_event(chosen, :concern)
     :notice => outcome is :matched(chosen) and chosen.is_notice()
+    :duplicate => is_duplicate
     :superseded => outcome is :matched(chosen) and chosen.history.versions().size > 1
     :reinstated => outcome is :matched(chosen)
       and has_event(chosen, :reinstatement)

@@ -79,11 +79,9 @@ fn opening_label(line: Str, earlier: [Block]) -> Label? {
 
   step = label.value - (previous?.value else 0)
   may_be_year = 1500 <= label.value <= 2099 and step > 100
-  if step == 1 or (not may_be_year and (label.style is :bracketed or opens_reference(label.rest))) {
-    label
-  } else {
-    none
-  }
+  is_in_sequence = step == 1 or (label.style is :punctuated and 0 <= step <= 20)
+  looks_like_start = label.style is :bracketed or opens_reference(label.rest)
+  if is_in_sequence or (looks_like_start and not may_be_year) { label } else { none }
 }
 
 fn opens_reference(rest: Str) -> Bool {

@@ -7,6 +7,7 @@ test "numbers are kept as typed, with their gaps and repeats" {
     == "1=Ames|2=Bell|3=Cole|4=Dunn|5=Eno"
   expect outline("07. Ames\n12. Bell\n12. Cole\n3. Dunn") == "07=Ames|12=Bell|12=Cole|3=Dunn"
   expect outline("1\tAmes\n2\u{a0}Bell\n4 Cole") == "1=Ames|2=Bell|4=Cole"
+  expect outline("1. Ames\n9. doi:10.1/x") == "1=Ames|9=doi:10.1/x"
   expect outline("1. Ames\n2.\n3. Cole") == "1=Ames|2=|3=Cole"
 }
 

@@ -3,6 +3,7 @@ import printf
 import time { Date }
 import ./checkup { Finding }
 import ./citation
+import ./duplicates
 import ./marks { Mark }
 import ./reference_list { Reference }
 
@@ -11,12 +12,20 @@ pub data Entry { reference: Reference, wording: Text, marks: List<Mark>, details
 pub fn entries(references: [Reference], findings: [Finding], today: Date) -> List<Entry> {
   require findings.size == references.size
 
+  twins = duplicates.find(references, findings)
   var report = List<Entry>()
-  for at, reference in references { report.push(entry(reference, findings[at], today)) }
+  for at, reference in references {
+    twin: Text? = twins[at].map(other => "{references[other].number}")
+    report.push(entry(reference, findings[at], twin, today))
+  }
+
   report
 }
 
-fn entry(reference: Reference, finding: Finding, today: Date) -> Entry {
+// `twin` is the number of another reference to the same paper.
+fn entry(reference: Reference, finding: Finding, twin: Text?, today: Date) -> Entry {
+  var details = marks.details(finding, today)
+  if twin is some(number) { details.push("same paper as [{number}]") }
   Entry {
     reference,
     wording: if finding.outcome is :matched(chosen) {
@@ -24,8 +33,8 @@ fn entry(reference: Reference, finding: Finding, today: Date) -> Entry {
     } else {
       reference.body
     },
-    marks: marks.marks_for(finding, today),
-    details: marks.details(finding, today),
+    marks: marks.marks_for(finding, twin is not none, today),
+    details,
   }
 }
 
