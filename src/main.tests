@@ -1,6 +1,6 @@
 // These tests run the real main against fake servers, on a simulated network. Each begins on
 // 2027-03-01.
-import server/scenarios { CommandResult, checkpoint, peer_address, run_command }
+import server/scenarios { CommandResult, checkpoint, peer_address, run_command, set_peer }
 import ./fake_servers { Library }
 import ./samples { doi_of, link, salt }
 import ./work { Author, Work }
@@ -165,6 +165,45 @@ test "duplicates are marked at both ends, and both stay in the list" {
 test "a paper and its notice aren't duplicates" {
   with_servers(() => {
     expect marks_of("{coffee}\n5. Cole A. Retraction: Coffee cures colds") == "WITHDRAWN|NOTICE"
+  })
+}
+
+test "when a server fails, the reference stays as typed and is marked" {
+  with_servers(() => {
+    set_peer(each("index", "notices"), each(:down, :stall, :drop, :status(404), :status(503)))
+    run = check(coffee)
+    expect run.exit_code == 3 and run.stderr == ""
+    expect run.stdout.starts_with("[4] {coffee[3..]}\n    typed: {coffee}\n    ** NOT CHECKED **\n")
+  })
+}
+
+test "a server that has stopped answering is given up on" {
+  with_servers(() => {
+    set_peer("index", :stall)
+    start = Clock.now()
+    expect marks_of("{coffee}\n".repeat(100)).count("NOT CHECKED") == 100
+    expect Clock.now() - start < 2m
+  })
+}
+
+// Expects that each entry is what it is on a good day, or else is marked as not checked.
+fn expect_right_or_marked(run: CommandResult, good: CommandResult) {
+  entries = run.stdout.split_text("\n\n")
+  good_entries = good.stdout.split_text("\n\n")
+  expect entries.size == good_entries.size
+  for at, entry in entries[..entries.size - 1] {
+    expect entry == good_entries[at] or (entry.contains("** NOT CHECKED **") and run.exit_code == 3)
+  }
+}
+
+const mixed_list =
+  "{coffee}\n5. Bell A. Annual tea survey. Gut 2010\n6. Dunn A. Naps improve recall"
+
+test "flaky servers never change a verdict, in whatever order the references are checked" {
+  with_servers(() => {
+    good = check(mixed_list)
+    for server in ["index", "notices"] { set_peer(server, :flaky(40)) }
+    expect_right_or_marked(simulate(only: [], () => check(mixed_list)), good)
   })
 }
 

@@ -3,6 +3,7 @@ import json { Json }
 import web
 import ./doi { Doi }
 import ./history { History, Link }
+import ./outages { Outages, Server }
 import ./queries { Query }
 import ./work { Work }
 
@@ -26,6 +27,25 @@ fn client_for(url: Url) -> web.Client {
   web.Client { site: web.site(url), timeout: 10s, retry }
 }
 
+fn Servers.get<T: Json + Owned>(self, server: Server, path: Url) -> T {
+  if Outages.is_down(server) {
+    fail Unavailable { reason: "{server.title} kept failing, so it wasn't asked" }
+  }
+
+  api = match server {
+    :index => @index
+    :notices => @notices
+  }
+
+  reply = api.get_json<T>(path) catch e {
+    Outages.record(server, has_failed: true)
+    fail Unavailable { reason: "{server.title} failed: {e.operator_message()}" }
+  }
+
+  Outages.record(server, has_failed: false)
+  reply
+}
+
 data Works is Json { works: List<Work> }
 data Links is Json { links: List<Link> }
 
@@ -40,11 +60,7 @@ pub fn Servers.search(self, query: Query) -> List<Work> {
     .add_query_param("volume", query.volume)
     .add_query_param("page", query.page)
     .add_query_param("text", query.text)
-  reply = @index.get_json<Works>(path) catch e {
-    fail Unavailable { reason: "the index failed: {e.operator_message()}" }
-  }
-
-  reply.works
+  @get<Works>(:index, path).works
 }
 
 // Follows links forward from a work, through its later versions and the notices about them.
@@ -70,10 +86,7 @@ pub fn Servers.history_of(self, subject: Doi) -> History {
 
 // A 404 is a failure too. If it meant "no notices", a mistyped address would pass every paper.
 fn Servers.links_naming(self, document: Doi) -> List<Link> {
-  reply = @notices.get_json<Links>("/links?doi={document.name}") catch e {
-    fail Unavailable { reason: "the notice server failed: {e.operator_message()}" }
-  }
-
+  reply = @get<Links>(:notices, "/links?doi={document.name}")
   if reply.links.any(link => link.doi != document and link.about != document) {
     fail Unavailable { reason: "the notice server sent a link that doesn't name {document}" }
   }
