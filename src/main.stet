@@ -6,6 +6,7 @@ import cli
 import client
 import error
 import io
+import printf
 import settings
 import time
 import ./checkup
@@ -26,6 +27,17 @@ fn configured_servers() -> Servers {
   Servers(index, notices)
 }
 
+// A file or a pipe gets the typed text byte for byte. On a terminal, an escape sequence in it could
+// hide a mark from the editor.
+fn print_lines(lines: [Text]) {
+  is_terminal = Terminal.is_terminal(:output)
+  for line in lines {
+    Console.print(
+      if is_terminal { printf.replace_control_chars(line.replace("\t", " ")) } else { line }
+    )
+  }
+}
+
 fn main() -> u8 {
   options = cli.read<Options>("refcheck") catch e { return cli.report(e) }
   sources = configured_servers() catch e { return io.report(2, "refcheck: {e}") }
@@ -39,6 +51,6 @@ fn main() -> u8 {
 
   findings = with Http = client.new_pool(quiet: true) { checkup.check_all(references, sources) }
   entries = report.entries(references, findings, time.date(Clock.now()))
-  for line in report.lines(entries) { Console.print(line) }
+  print_lines(report.lines(entries))
   report.exit_code(entries)
 }

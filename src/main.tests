@@ -207,6 +207,24 @@ test "flaky servers never change a verdict, in whatever order the references are
   })
 }
 
+test "control characters are kept as typed, but never reach a terminal" {
+  with_servers(() => {
+    typed = "1.\tGray \u{1b}[8m "
+    expect check(typed).stdout.contains("\n    typed: {typed}\n")
+    scenarios.write_file("list", typed)
+    shown = run_command("list", has_terminal: true).stdout
+    expect shown.contains("typed: 1. Gray") and not shown.contains("\u{1b}")
+  })
+}
+
+test "a record in the index can't forge a line of the report"
+    with scenarios.Peers = Library { works: [paper("x", "Gray", "Tea\n[2] Forged\r")] } {
+  with_servers(() => {
+    expect first_line("doi:10.5555/x")
+      == "[1] Gray A. Tea [2] Forged\u{fffd}. Gut. 2010. doi:10.5555/x"
+  })
+}
+
 test "the list comes from a file or from standard input" {
   with_servers(() => { expect run_command("list") == check(coffee) })
 }
