@@ -23,6 +23,11 @@ pub table Mark    | title: Str {
 }
 
 pub fn marks_for(finding: Finding, is_duplicate: Bool, today: Date) -> List<Mark> {
+  claim if finding.outcome is :matched(chosen)
+      and chosen.history.is_withdrawn(chosen.history.subject, today) {
+    result.has(:withdrawn)
+  }
+
   Mark.all.filter(mark => applies(mark, finding, is_duplicate, today))
 }
 

@@ -22,7 +22,7 @@ const headings: List<Text> = [
 ]
 
 pub fn split(text: Str) -> List<Reference> {
-  var lines = text.trim_prefix("\u{feff}").lines()
+  var lines = text.trim_prefix("\u{feff}").lines().map(line => "{line}")
   if lines.find_where(line => not line.is_blank()) is some(first) and is_heading(lines[first]) {
     lines[first] = ""
   }
@@ -41,9 +41,15 @@ pub fn split(text: Str) -> List<Reference> {
 
 fn is_heading(line: Str) -> Bool { headings.has(line.trim().trim_suffix(":").lower_ascii()) }
 
-fn group(lines: [Str]) -> List<Block> {
+fn group(lines: [Text]) -> List<Block> {
+  // No typed line is lost, repeated, moved or changed.
+  claim result.flat_map(block => block.lines) == lines.filter(line => not line.is_blank())
+
   var blocks = List<Block>()
   for at, line in lines {
+    invariant blocks.flat_map(block => block.lines)
+      == lines[..at].filter(done => not done.is_blank())
+
     if line.is_blank() { continue }
     label = opening_label(line, blocks)
     follows_text = at > 0 and not lines[at - 1].is_blank()

@@ -12,6 +12,19 @@ pub data Entry { reference: Reference, wording: Text, marks: List<Mark>, details
 pub fn entries(references: [Reference], findings: [Finding], today: Date) -> List<Entry> {
   require findings.size == references.size
 
+  // Every reference has its entry, in order, and only a match changes its wording.
+  claim result.size == references.size
+  claim every at, item in result { item.reference == references[at] }
+  claim every at, item in result {
+    if findings[at].outcome is not :matched(_) {
+      item.wording == references[at].body and not item.marks.is_empty()
+    }
+  }
+
+  claim every at, item in result {
+    item.marks.has(:not_checked) == (findings[at].outcome is :not_checked(_))
+  }
+
   twins = duplicates.find(references, findings)
   var report = List<Entry>()
   for at, reference in references {
@@ -39,11 +52,19 @@ fn entry(reference: Reference, finding: Finding, twin: Text?, today: Date) -> En
 }
 
 pub fn lines(report: [Entry]) -> List<Text> {
+  claim every item in report {
+    every typed in item.reference.lines { result.has("    typed: {typed}") }
+  }
+
   report.flat_map(item => item.lines()) + summary(report)
 }
 
 // A server's text has its control characters replaced, so that it can't forge a line.
 fn Entry.lines(self) -> List<Text> {
+  claim result.size > @reference.lines.size
+  claim result[0].starts_with("[{@reference.number}] ")
+  claim every at, typed in @reference.lines { result[at + 1] == "    typed: {typed}" }
+
   var shown: List<Text> = ["[{@reference.number}] {one_line(@wording)}"]
   for line in @reference.lines { shown.push("    typed: {line}") }
   if not @marks.is_empty() {
@@ -73,6 +94,9 @@ fn summary(report: [Entry]) -> List<Text> {
 }
 
 pub fn exit_code(report: [Entry]) -> u8 {
+  claim (result == 0) == every item in report { item.marks.is_empty() }
+  claim (result == 3) == any item in report { item.marks.has(:not_checked) }
+
   if report.any(item => item.marks.has(:not_checked)) { return 3 }
   if report.any(item => not item.marks.is_empty()) { 1 } else { 0 }
 }
