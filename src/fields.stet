@@ -56,6 +56,7 @@ const plain_marks: List<(Text, Text)> = [
   ("–", "-"),
   ("‐", "-"),
   ("−", "-"),
+  ("...", " "),
   ("--", " - "),
   ("“", "\""),
   ("”", "\""),
@@ -86,6 +87,7 @@ const remark_openings: List<Text> = [
   "[internet]",
   "[cited",
   "epub ",
+  "in press.",
   "pmid",
   "pmcid",
   "available from:",

@@ -23,6 +23,8 @@ test outline {
   "Ames J. Eff. of salt on cardiovasc. risk. Sleep" => "Ames|Eff. of salt on cardiovasc. risk|Sleep|0 - -"
   "Ames J. 2018 salt guidelines. Sleep 2019;3:4" => "Ames|2018 salt guidelines|Sleep|2019 3 4"
   "J. Ames, Phys. Rev. Lett. 12, 45 (2001)" => "Ames||Phys. Rev. Lett|2001 12 45"
+  "Ames J. Salt in men. Nature. 1953. In press." => "Ames|Salt in men|Nature|1953 - -"
+  "Ames, J., … & Berg, F. (2001). Salt in men." => "Ames|Salt in men||2001 - -"
   "ames salt and sleep 2001"                => "-|ames salt and sleep||2001 - -"
   ""                                        => "-|||0 - -"
 }

@@ -104,7 +104,8 @@ pub fn find(tokens: [Text], has_year: Bool) -> Run? {
     })
 
     if not only_dates_title
-        and (run.end == tokens.size or (is_set_off and numbers.any(n => n.may_be_year()))) {
+        and (run.end == tokens.size
+          or (is_set_off and numbers.size > 1 and numbers.any(n => n.may_be_year()))) {
       return run
     }
   }
@@ -121,10 +122,21 @@ fn is_complete(tokens: [Text]) -> Bool {
   numbers.size >= 3 and numbers.any(n => n.may_be_year() or n.hint is not :nothing)
 }
 
+// As the 2 does in "Salt and sleep, part 2. 2005".
+fn ends_title(tokens: [Text], at: Int) -> Bool {
+  number = tokens[at].strip_suffix(".") else return false
+  before = tokens.get(at - 1) else return false
+  number.size < 4
+    and number.to_int() is not none
+    and before.bytes.all(c => c is 'a'..='z')
+    and hint_of(before) is none
+}
+
 fn runs_of_numbers(tokens: [Text]) -> List<Run> {
   var runs = List<Run>(), start: Size = 0
   for at in 0..=tokens.size {
     if at < tokens.size
+        and not ends_title(tokens, at)
         and pieces(tokens[at]).all(piece => is_number(piece) or hint_of(piece) is not none) {
       continue
     }

@@ -17,7 +17,9 @@ test located {
   "PLoS Med 2005;2:e124", none                           => "2005 2 e124"
   "Nature 1953;171", none                                => "1953 171 -"
   "Nature, 1953b.", none                                 => "1953 - -"
-  "Nature. 1953. In press.", none                        => "1953 - -"
+  "Nature. 1953;171. Review.", none                      => "1953 171 -"
+  "Cancer statistics, 2020. CA Cancer J Clin", none      => "none"
+  "Salt and sleep, part 2. 2005.", none                  => "2005 - -"
   "Statistics, 2020. CA 2021;70:7-30", none              => "2021 70 7"
   "Types 6, 11, 16 in March 1-30, 2020. MMWR 2021", none => "2021 - -"
   "Cancer statistics, 2020.", 2021                       => "none"

@@ -10,7 +10,7 @@ const points_to_consider = 40
 
 table title_points(likeness: Likeness) -> Int {
   :same      => 60
-  :shortened => 55
+  :shortened => 52
   :near      => 30
   :absent    => 0
   :different => -35

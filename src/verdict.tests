@@ -44,6 +44,16 @@ test "a DOI and a title that point at different parts leave a doubt" {
   expect choose("Ames J. Salt and sleep, part II. J Sleep Res 2001. 10.5555/salt", works) is none
 }
 
+test "a number at the end of a title still tells two works apart" {
+  part_one = Work { ..salt(), title: "Salt and sleep, part 1", volume: "2" }
+  expect choose("Ames J. Salt and sleep, part 2. 2001.", [part_one]) is none
+
+  yearly = Work { ..salt(), title: "Sleep statistics, 2001" }
+  expect choose("Ames J. Sleep statistics, 2001. J Sleep Res", [yearly]) == 0
+  expect choose("Ames J. Sleep statistics, 2002. J Sleep Res", [yearly]) is none
+  expect choose("Ames J. Sleep statistics, 2002.", [yearly]) is none
+}
+
 test "a notice neither wins nor blocks the paper, however it's known" {
   twin = Work { ..salt(), doi: doi_of("twin") }
   notice = each(
