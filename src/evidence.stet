@@ -68,32 +68,45 @@ fn compare_exactly(typed: Text?, indexed: Text?) -> Agreement {
 
 // Ends the authors where the work's own names end, unless what follows them already matches.
 fn with_authors_of(fields: Fields, work: Work) -> Fields {
-  if compare_title(with_journal_of(fields, work), work) is :same { return fields }
+  likeness = compare_title(with_journal_of(fields, work), work)
+  if likeness is :same { return fields }
   if fields.title() == "" and compare_journal(fields.journal(), work) is :agrees { return fields }
 
   end = end_of_names(fields.tokens, work) else return fields
   moved = Fields { ..fields, title_start: end, journal_start: max(end, fields.journal_start) }
-  is_better = end > fields.title_start
-    or compare_title(with_journal_of(moved, work), work) is :same | :shortened | :absent
+  is_better = match compare_title(with_journal_of(moved, work), work) {
+    :same | :shortened | :absent => true
+    :near => likeness is not :shortened
+    :different => false
+  }
+
   if is_better { moved } else { fields }
 }
+
+// Given names that the index only has as initials, as in "Ames, Jane, and Fay Müller".
+const most_unknown_names = 3
 
 fn end_of_names(tokens: [Text], work: Work) -> Size? {
   surnames = Set.of(work.authors.flat_map(author => words.plain(author.family)))
   given_names = Set.of(work.authors.flat_map(author => given_name_forms(author.given else "")))
-  var end: Size? = none, is_surname_first = false
+  var end: Size? = none, is_surname_first = false, unknown_names = 0
   for at, token in tokens {
-    parts = words.plain(token)
-    if not parts.all(
-      word => surnames.has(word) or given_names.has(word) or word is "and" | "et" | "al"
-    ) {
+    parts = words.plain(token).filter(word => word is not "and" | "et" | "the")
+    if parts.any(word => surnames.has(word) or word == "al") {
+      if at == 0 { is_surname_first = true }
+      unknown_names = 0
+      end = at + 1
+    } else if parts.all(word => given_names.has(word)) {
+      // In "J. Ames, J. Sleep Res.", the second J isn't an initial.
+      if is_surname_first and unknown_names == 0 { end = at + 1 }
+    } else if unknown_names < most_unknown_names
+        and token.get(0) is some('A'..='Z')
+        and at > 0
+        and not tokens[at - 1].ends_with(".") {
+      unknown_names += 1
+    } else {
       break
     }
-
-    // In "J. Ames, J. Sleep Res.", the second J isn't an initial.
-    has_surname = parts.any(word => surnames.has(word))
-    if at == 0 { is_surname_first = has_surname }
-    if has_surname or is_surname_first or parts.has("al") { end = at + 1 }
   }
 
   end

@@ -6,6 +6,7 @@ test "odd punctuation doesn't hide a match" {
   reference = each(
     "Ames JD, Mueller F. Dietary salt and disturbed sleep: a cohort study. J Sleep Res 2001",
     "Jane D. Ames and Fay Müller, Dietary salt and disturbed sleep, a cohort study, J Sleep Res 2001",
+    "Ames, Janet, and Fay HC Müller. Dietary salt and disturbed sleep: a cohort study. J Sleep Res 2001",
     "ames muller dietary salt and disturbed sleep cohort study j sleep res 2001",
     "AMES et al. Diet. Salt & Disturb. Sleep. Cohort Stud. J. Sleep Res. 2001",
   )

@@ -92,6 +92,8 @@ pub fn compare(typed: Title, indexed: Title) -> Likeness {
   theirs = words.significant(indexed.text)
   if ours.is_empty() or theirs.is_empty() { return :absent }
 
+  if ours.join("") == theirs.join("") { return :same }  // "nonspecific" and "non-specific"
+
   is_start = words.count_in_order(ours, theirs.first_items(ours.size)) == ours.size
   if is_start and ours.size == theirs.size { return :same }
   if ours.size < 3 and ours.size * 2 < theirs.size {

@@ -25,6 +25,7 @@ fn likeness(typed: Str, indexed: Str) -> Likeness { compare(parse(typed), parse(
 
 test likeness {
   "Mol. struct. nucleic acids", "The molecular structure of nucleic acids" => :same
+  "Nonspecific colitis", "Non-specific colitis"              => :same
   "Salt and sleep", "RETRACTED: Salt and sleep"              => :same
   "Erratum: Salt and sleep", "Correction to: Salt and sleep" => :same
   "Salt and sleep", "Salt and sleep: a cohort study"         => :shortened

@@ -107,7 +107,7 @@ fn journal_words(name: Str) -> List<Text> {
 
   found.dedup()
 
-  var joined = found.join(" ")
+  var joined = found.join(" ").replace(" a ", " ")
   for country in [" united states america", " usa", " u s a"] {
     joined = joined.trim_suffix(country)
   }

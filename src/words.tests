@@ -31,6 +31,7 @@ test "words are paired once each, and in order" {
 
 test names_journal {
   "N. Engl. J. Med.", "The New England Journal of Medicine" => true
+  "CA Cancer J Clin", "CA: A Cancer Journal for Clinicians" => true
   "NEJM", "New England Journal of Medicine"  => true
   "British Medical Journal", "BMJ"           => true
   "Proc Natl Acad Sci U S A", "Proceedings of the National Academy of Sciences" => true
