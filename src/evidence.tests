@@ -46,3 +46,26 @@ test "a notice is known by its type or by its title" {
   expect Work { ..salt(), title: "Erratum: Dietary salt" }.is_indexed_as_notice()
   expect not Work { ..salt(), title: "RETRACTED: Dietary salt" }.is_indexed_as_notice()
 }
+
+table Piece | text: Str {
+  surname   | "Ames"
+  accented  | "Müller,"
+  initial   | "J."
+  joiner    | "and"
+  et_al     | "et al."
+  year      | "(2001)"
+  numbers   | "2001;12(3):45-9."
+  number    | "12,"
+  word      | "sleep."
+  label     | "Erratum:"
+  remark    | "[cited"
+  bracket   | "]."
+  dash      | "—"
+  address   | "doi:10.1/x"
+}
+
+test "fields in any order can be compared" (pieces: List<Piece>, noise: Text) {
+  reference = pieces.map(piece => piece.text).join(" ")
+  expect against_salt(reference).title is not :same | :shortened
+  _ = compare(fields.parse("{reference} {noise}"), Work { ..salt(), title: noise, journal: noise })
+}
