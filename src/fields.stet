@@ -77,8 +77,6 @@ fn is_link(token: Str) -> Bool {
 const remark_openings: List<Text> = [
   "erratum in:",
   "retraction in:",
-  "retraction of:",
-  "erratum for:",
   "comment in:",
   "update in:",
   "expression of concern in:",

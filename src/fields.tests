@@ -42,6 +42,7 @@ test "an author may cite a notice on purpose" {
   expect parse("Ames J. Retraction—Salt in men. Sleep 2002;13:9").cites_notice()
   expect parse("Ames J. Erratum. Sleep 2002;13:9").cites_notice()
   expect parse("The editors. Retraction: Salt in men. Sleep 2002;13:9").cites_notice()
+  expect parse("Ames J. Retraction of: Salt in men. Sleep 2002;13:9").cites_notice()
   expect parse("Retraction: Salt in men. Sleep 2002;13:9").cites_notice()
   expect not parse("Ames J. RETRACTED: Salt in men. Sleep 2001;12:45").cites_notice()
 }

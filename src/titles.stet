@@ -94,6 +94,12 @@ pub fn compare(typed: Title, indexed: Title) -> Likeness {
 
   if ours.join("") == theirs.join("") { return :same }  // "nonspecific" and "non-specific"
 
+  // "Correction to X" has no label, but it can't be what someone who typed just X means.
+  if label_named(theirs[0])?.is_notice == true
+      and not ours.any(word => words.stands_for(word, theirs[0])) {
+    return :different
+  }
+
   is_start = words.count_in_order(ours, theirs.first_items(ours.size)) == ours.size
   if is_start and ours.size == theirs.size { return :same }
   if ours.size < 3 and ours.size * 2 < theirs.size {

@@ -36,5 +36,8 @@ test likeness {
   "Salt and sleep, part VII", "Salt and sleep, part VIII"    => :near
   "Salt and sleep", "Sugar and sleep"                        => :different
   "Correction: Salt and sleep", "Retraction: Salt and sleep" => :different
+  "Salt and sleep", "Correction to Salt and sleep"           => :different
+  "Salt and sleep", "Retraction for Ames et al., Salt and sleep" => :different
+  "Corr. of scoliosis", "Correction of scoliosis"            => :same
   "", "Salt and sleep"                                       => :absent
 }
