@@ -79,6 +79,19 @@ test "a rival that the typed year hides still stops the rewrite" {
   })
 }
 
+// The search by title has no room for the rival, which only the search by volume finds.
+fn crowded_library() -> Library {
+  cited = Work { ..paper("cited", "Bell", "Tea survey"), volume: "7" }
+  crowd = List.filled_by(49, n => paper("{n}", "Bell", "Region {n} tea survey"))
+  Library { works: [cited] + crowd + [Work { ..cited, doi: doi_of("rival") }] }
+}
+
+test "a full page of results doesn't end the search" with scenarios.Peers = crowded_library() {
+  with_servers(() => {
+    expect check("Bell A. Tea survey. Gut 2010;7").stdout.contains("no candidate clearly beats")
+  })
+}
+
 fn marks_of(list: Str) -> Text {
   check(list).stdout
     .lines()
