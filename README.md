@@ -67,7 +67,8 @@ about `about`. In one of type `published`, it's a later version of `about`. The 
   between two candidates, and one whose title was judged different is never chosen. Splitting a
   reference into fields, judging them and searching are only tested.
 - **Notices.** It's proved that a work that either server shows to be a notice is never chosen,
-  unless the reference reads as citing a notice. Recognizing one by its words is only tested.
+  unless the reference reads as citing a notice. Recognizing one by its type or its words is only
+  tested.
 - **The typed text.** It's proved that grouping lines into references loses and changes none but
   blank ones, and that each reference's entry has its number and its exact lines. Reading the
   numbers, skipping a heading and printing are only tested.
@@ -78,4 +79,5 @@ about `about`. In one of type `published`, it's a later version of `about`. The 
   lookups failed, and that one that wasn't checked is marked. Telling a bad answer from a good one
   is only tested.
 
-Duplicates, the other marks and the tidy wording are only tested.
+Duplicates, the other marks, the tidy wording and the code that passes each step's answer to the next
+are only tested.
